@@ -11,9 +11,6 @@ pub data Action { name: Text, time: Moment }
 // When a visitor took each step, as far as they got.
 pub data Journey { times: List<Moment> } where times.size > 0
 
-// The last moment at which a step still counts.
-pub fn Funnel.deadline(self, start: Moment) -> Moment { start + @time_limit }
-
 // A path has the position in `actions` of each step that was taken. This says whether the action
 // at `next` can be the step that follows the first `step` of them.
 spec fn can_follow(funnel: Funnel, actions: [Action], path: [Int], step: Int, next: Int) -> Bool {
@@ -26,28 +23,30 @@ spec fn can_follow(funnel: Funnel, actions: [Action], path: [Int], step: Int, ne
     }
 }
 
+// A tie goes to the action that's listed first.
+spec fn is_no_later(actions: [Action], a: Int, b: Int) -> Bool {
+  actions[a].time < actions[b].time or (actions[a].time == actions[b].time and a <= b)
+}
+
+spec fn is_earliest_path(funnel: Funnel, actions: [Action], path: [Int]) -> Bool {
+  path.size <= funnel.steps.size
+    and (every position in path { 0 <= position < actions.size })
+    // Each step is an action of its own, taken in order and within the time limit.
+    and (every step in 0..path.size { can_follow(funnel, actions, path, step, path[step]) })
+    // No earlier action would have done, and the path only stops when none can continue it.
+    and every step in 0..min(path.size + 1, funnel.steps.size) {
+      every other in 0..actions.size {
+        if can_follow(funnel, actions, path, step, other) {
+          step < path.size and is_no_later(actions, path[step], other)
+        }
+      }
+    }
+}
+
 // Takes the earliest action that fits each step, since that leaves the most room for the rest. The
 // actions needn't be sorted, and those at the same moment count in whichever order fits.
 fn Funnel.path(self, actions: [Action]) -> List<Int> {
-  claim result.size <= @steps.size
-  claim every position in result { 0 <= position < actions.size }
-
-  // Each step is an action of its own, taken in order and within the time limit.
-  claim every step in 0..result.size { can_follow(self, actions, result, step, result[step]) }
-
-  // No earlier action would have done.
-  claim every step in 0..result.size {
-    every other in 0..actions.size {
-      if can_follow(self, actions, result, step, other) {
-        actions[result[step]].time <= actions[other].time
-      }
-    }
-  }
-
-  // The path only stops short when no action can continue it.
-  claim if result.size < @steps.size {
-    every other in 0..actions.size { not can_follow(self, actions, result, result.size, other) }
-  }
+  claim is_earliest_path(self, actions, result)
 
   var path = List<Int>()
   while path.size < @steps.size { path.push(@next_action(actions, path) else break) }
@@ -60,16 +59,16 @@ fn Funnel.next_action(self, actions: [Action], path: [Int]) -> Int? {
   claim if result is some(next) { can_follow(self, actions, path, path.size, next) }
   claim every other in 0..actions.size {
     if can_follow(self, actions, path, path.size, other) {
-      result is some(next) and actions[next].time <= actions[other].time
+      result is some(next) and is_no_later(actions, next, other)
     }
   }
 
   var earliest: Int? = none
   for position, action in actions {
     if action.name != @steps[path.size] or path.has(position) { continue }
-    if path.last() is some(previous)
-        and not (actions[previous].time <= action.time <= @deadline(actions[path[0]].time)) {
-      continue
+    if path.last() is some(previous) {
+      if action.time < actions[previous].time { continue }
+      if action.time - actions[path[0]].time > @time_limit { continue }
     }
 
     if earliest is some(best) and actions[best].time <= action.time { continue }
@@ -89,4 +88,68 @@ pub fn Funnel.follow(self, actions: [Action]) -> Journey? {
   path = @path(actions)
   if path.is_empty() { return none }
   Journey { times: path.map(position => actions[position].time) }
+}
+
+pub type Outcome = finished | gave_up | still_has_time
+
+// `complete_through` is the last moment for which nothing is still on its way to the export.
+pub fn Funnel.outcome(self, journey: Journey, complete_through: Moment) -> Outcome {
+  claim (result is :finished) == (journey.times.size >= @steps.size)
+  claim (result is :gave_up)
+    == (journey.times.size < @steps.size and complete_through - journey.times[0] >= @time_limit)
+
+  if journey.times.size >= @steps.size { return :finished }
+  if complete_through - journey.times[0] >= @time_limit { :gave_up } else { :still_has_time }
+}
+
+// Whatever arrives late, it can't show that someone who was said to give up got any further.
+pub proof fn giving_up_is_final(
+  funnel: Funnel,
+  known: [Action],
+  eventually: [Action],
+  complete_through: Moment,
+) {
+  require known.size <= eventually.size
+  require every at in 0..known.size { eventually[at] == known[at] }
+  require every at in known.size..eventually.size { eventually[at].time > complete_through }
+  claim if funnel.follow(known) is some(journey)
+      and funnel.outcome(journey, complete_through) is :gave_up {
+    funnel.follow(eventually) == journey
+  }
+
+  if funnel.follow(known) is some(journey)
+      and funnel.outcome(journey, complete_through) is :gave_up {
+    before = funnel.path(known)
+    after = funnel.path(eventually)
+    paths_agree(funnel, known, before, eventually, after, before.size)
+    prove not can_follow(funnel, known, before, before.size, after.get(before.size) else 0)
+    prove after.size == before.size
+  }
+}
+
+// Actions that come after a visitor's deadline don't change the first `count` steps of their path.
+proof fn paths_agree(
+  funnel: Funnel,
+  known: [Action],
+  before: [Int],
+  eventually: [Action],
+  after: [Int],
+  count: Int,
+) {
+  require is_earliest_path(funnel, known, before), is_earliest_path(funnel, eventually, after)
+  require 0 <= count <= before.size, before.size > 0, known.size <= eventually.size
+  require every at in 0..known.size { eventually[at] == known[at] }
+  require every at in known.size..eventually.size {
+    eventually[at].time - known[before[0]].time > funnel.time_limit
+  }
+
+  claim count <= after.size and every step in 0..count { after[step] == before[step] }
+
+  if count > 0 {
+    step = count - 1
+    paths_agree(funnel, known, before, eventually, after, step)
+    prove can_follow(funnel, eventually, after, step, before[step])
+    prove step < after.size and is_no_later(eventually, after[step], before[step])
+    prove can_follow(funnel, known, before, step, after[step])
+  }
 }

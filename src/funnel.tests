@@ -59,3 +59,12 @@ test "no other choice of actions gets further" (steps: FewSteps, actions: FewAct
   named = actions.map(((name, at)) => (name.name, Int(at)))
   expect hours_reached(steps.map(step => step.name).join(" "), named).size == expected
 }
+
+test "a visitor has time until the export reaches their deadline" {
+  funnel = Funnel { steps: ["visit", "join"], time_limit: 10h }
+  unfinished = Journey { times: [hour(1)] }
+  expect funnel.outcome(unfinished, hour(0)) == :still_has_time
+  expect funnel.outcome(unfinished, hour(11) - 1us) == :still_has_time
+  expect funnel.outcome(unfinished, hour(11)) == :gave_up
+  expect funnel.outcome(Journey { times: [hour(1), hour(2)] }, hour(each(0, 99))) == :finished
+}
