@@ -1,9 +1,10 @@
 // Decides whose activity an event is, from the links between sessions and accounts.
+import json { Json }
 
 // An empty id would join everyone who lacks one into a single visitor.
 pub type Id = Text where not it.is_empty(), "can't be empty"
 
-pub data Link { session_id: Id, account_id: Id }
+pub data Link is Json { session_id: Id, account_id: Id }
 
 // Who an event says that it came from, or who it's credited to once the links are known.
 pub type Visitor = account(Id) | anonymous(Id)

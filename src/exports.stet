@@ -1,0 +1,81 @@
+// Downloads the events from the analytics service, and the links from the accounts server.
+import json { Json }
+import time
+import web
+import ./activity { Event }
+import ./funnel { Action }
+import ./identity { Id, Link, Sessions, Visitor }
+import ./paging
+
+pub type Servers { analytics: web.Client, accounts: web.Client }
+
+// `events` has those that are named after a step, including any that were resent.
+pub data Exports { events: List<Event>, sessions: Sessions, complete_through: Moment }
+
+pub data DownloadFailed { message: LogLine }
+
+data ExportedEvent is Json {
+  id: Id,
+  name: Text,
+  time: time.Timestamp,
+  session_id: Text?,
+  account_id: Text?,
+}
+
+// One page that fails loses the whole download, and asking again changes nothing.
+fn patient(take api: web.Client) -> web.Client {
+  retry = web.Retry {
+    max_attempts: 5,
+    statuses: [429, 500, 502, 503, 504],
+    first_delay: 1s,
+    max_delay: 8s,
+  }
+
+  web.Client { ..api, timeout: 60s, retry }
+}
+
+pub fn Servers.from_env() -> Servers {
+  Servers {
+    analytics: patient(web.from_env(url: "ANALYTICS_URL", bearer: "ANALYTICS_TOKEN")),
+    accounts: patient(web.from_env(url: "ACCOUNTS_URL", bearer: "ACCOUNTS_TOKEN")),
+  }
+}
+
+// Some exporters write an empty string for an id that they don't have.
+fn given(id: Text?) -> Id? { Id.of(try id) }
+
+fn ExportedEvent.sender(self) -> Visitor? {
+  if given(@account_id) is some(account) {
+    :account(account)
+  } else {
+    :anonymous(try given(@session_id))
+  }
+}
+
+// A signed-in event shows that its account used its session, even if the accounts server hasn't
+// said so.
+fn ExportedEvent.link(self) -> Link? {
+  Link { session_id: try given(@session_id), account_id: try given(@account_id) }
+}
+
+pub fn Servers.download(self, steps: [Text]) -> Exports {
+  started = Clock.now()
+  var events = List<Event>(), sessions = Sessions()
+  events_through = paging.each_item<ExportedEvent>(@analytics, "/events", event => {
+    if event.link() is some(link) { sessions.add(link) }
+    if steps.has(event.name) {
+      action = Action { name: event.name, time: event.time.moment() }
+      events.push(Event { id: event.id, sender: event.sender(), action })
+    }
+  }) catch e {
+    fail DownloadFailed { message: "can't download the events: {e}" }
+  }
+
+  // The links come second, so that they're no older than the events that need them.
+  links_through = paging.each_item<Link>(@accounts, "/links", link => sessions.add(link)) catch e {
+    fail DownloadFailed { message: "can't download the links: {e}" }
+  }
+
+  // Whatever a server's clock says, it can't have exported what hasn't happened yet.
+  Exports { events, sessions, complete_through: min(started, min(events_through, links_through)) }
+}

@@ -1,0 +1,53 @@
+fn only_page(items: Str, complete_through: Moment) -> Text {
+  """
+    \{"items": [{items}], "next_cursor": null, "complete_through": "{complete_through}"\}
+    """
+}
+
+fn download_from(events_page: Str, links_page: Str) -> Exports {
+  var http = web.FakeHttp { replies: [web.reply(200, events_page), web.reply(200, links_page)] }
+  api = web.Client { site: web.site("https://exports.example") }
+  with Http = edit http {
+    Servers { analytics: copy api, accounts: api }.download(["visit", "join"])
+  }
+}
+
+fn download_items(events: [Text], links: Str = "") -> Exports {
+  download_from(only_page(events.join(","), Clock.now()), only_page(links, Clock.now()))
+}
+
+fn event(name: Str, ids: Str) -> Text {
+  """
+    \{"id": "1", "name": "{name}", "time": "2027-01-04T00:00:00+01:00", {ids}\}
+    """
+}
+
+test "an event's sender is its account, or else its session" {
+  exports = download_items([
+    event("join", `"session_id": "phone", "account_id": "ann"`),
+    event("visit", `"session_id": "phone", "account_id": ""`),
+    event("visit", `"session_id": "", "account_id": null`),
+  ])
+  expect exports.events.map(each => each.sender)
+    == [some(:account("ann")), some(:anonymous("phone")), none]
+}
+
+test "any signed-in event can show that a device is shared" {
+  exports = download_items(
+    [event("scroll", `"session_id": "kiosk", "account_id": "bob"`)],
+    `{"session_id": "kiosk", "account_id": "ann"}`,
+  )
+  expect exports.events.is_empty()
+  expect exports.sessions.credit(:anonymous("kiosk")) is none
+}
+
+test "a link to an empty account is refused" {
+  expect download_items([], `{"session_id": "phone", "account_id": ""}`) fails DownloadFailed { .. }
+}
+
+test "the exports are complete as far as the slower one, and never into the future" {
+  now = Clock.now()
+  (events, links, expected) = each((-2h, -1h, -2h), (-1h, -2h, -2h), (1h, 2h, 0h))
+  exports = download_from(only_page("", now + events), only_page("", now + links))
+  expect exports.complete_through == now + expected
+}
