@@ -181,3 +181,100 @@ test "a bad command line or setting is refused" {
     expect run.exit_code == 2 and run.stdout == "" and run.stderr.contains(message)
   })
 }
+
+// ## A plain model of the whole command, which calls none of its code
+
+type Name = visit | join | pay | scroll
+type Device = phone | laptop | kiosk
+type Account = ann | bob
+type Day = Int where 0 <= it <= 9
+
+data Sent { name: Name, day: Day, device: Device, account: Account?, is_resent: Bool }
+
+const model_steps: [Name] = [:visit, :join, :pay]
+const model_days = 3
+
+fn model_owner(event: Sent, events: [Sent], links: [(Device, Account)]) -> Text? {
+  if event.account is some(account) { return account.name }
+  users = Account.all.filter(
+    account => links.has((event.device, account))
+      or events.any(other => other.device == event.device and other.account == account)
+  )
+  match users {
+    [] => event.device.name
+    [account] => account.name
+    else => none
+  }
+}
+
+// Returns the day of each step that a visitor reached.
+fn model_days_reached(visitor: Str, events: [Sent], links: [(Device, Account)]) -> List<Int> {
+  var days = List<Int>()
+  for event in events.sorted_by(event => (event.day, model_steps.find(event.name) else 0)) {
+    if model_owner(event, events, links) != visitor or event.name != model_steps.get(days.size) {
+      continue
+    }
+
+    if days.is_empty() or event.day <= days[0] + model_days { days.push(event.day) }
+  }
+
+  days
+}
+
+fn model_median(days: [Int]) -> Text {
+  var middle = days.sorted()
+  while middle.size > 2 { middle = copy middle[1..middle.size - 1] }
+  if middle.is_empty() { return "-" }
+  match middle.sum() * 24 / middle.size {
+    0 => "0s"
+    12 => "12h 0m"
+    hours => "{hours / 24}d {hours % 24}h"
+  }
+}
+
+fn model_rows(label: Str, visitors: [List<Int>], complete_day: Int) -> List<Text> {
+  if visitors.is_empty() { return [] }
+  var lines: List<Text> = ["{label} visit {visitors.size} - - -"]
+  for step in 1..model_steps.size {
+    waits = visitors.filter(days => days.size > step).map(days => days[step] - days[step - 1])
+    deadlines = visitors.filter(days => days.size == step).map(days => days[0] + model_days)
+    gave_up = deadlines.count(day => day <= complete_day)
+    have_time = deadlines.count(day => day > complete_day)
+    lines.push("{model_steps[step].name} {waits.size} {gave_up} {have_time} {model_median(waits)}")
+  }
+
+  lines
+}
+
+test "the table matches the model" (
+  events: List<Sent>,
+  links: List<(Device, Account)>,
+  events_day: Day,
+  links_day: Day,
+) {
+  visitors = ["phone", "laptop", "kiosk", "ann", "bob"]
+    .map(visitor => model_days_reached(visitor, events, links))
+    .filter(days => not days.is_empty())
+  complete_day = min(events_day, links_day)
+  expected = model_rows("2027-01-04", visitors.filter(days => days[0] < 7), complete_day)
+    + model_rows("2027-01-11", visitors.filter(days => days[0] >= 7), complete_day)
+    + model_rows("All weeks", visitors, complete_day)
+
+  var items = List<Text>()
+  for id, sent in events {
+    item = event(id, sent.name.name, sent.day * 24, sent.device.name, sent.account?.name else "")
+    if sent.is_resent { items.insert(0, item) }
+    items.push(item)
+  }
+
+  with_servers(() => {
+    Peers.publish(
+      Export { items, complete_hour: events_day * 24 },
+      Export {
+        items: links.map(pair => link(pair.0.name, pair.1.name)),
+        complete_hour: links_day * 24,
+      },
+    )
+    expect rows(run_command("visit join pay --within {model_days}d")) == expected
+  })
+}
