@@ -3,7 +3,8 @@ import time
 import unicode
 import ./activity
 import ./exports { Exports }
-import ./funnel { Funnel }
+import ./funnel { Action, Funnel }
+import ./identity { Visitor }
 import ./tally { StepCounts, Tally }
 
 pub data Report {
@@ -23,10 +24,17 @@ pub data LeftOut {
 }
 
 pub fn assemble(funnel: Funnel, exports: Exports) -> Report {
-  claim tally.adds_up(funnel, result.counts.all_weeks, visitor_count(exports))
+  claim tally.adds_up(funnel, result.counts.all_weeks, visitors_in(exports).size)
   claim every week in result.counts.weeks {
-    tally.adds_up(funnel, week.steps, visitor_count(exports))
+    tally.adds_up(funnel, week.steps, visitors_in(exports).size)
   }
+
+  // The counts are of one journey for each visitor, judged by how complete the exports really are.
+  claim result.counts == tally.count(
+    funnel,
+    visitors_in(exports).filter_map((_, actions) => funnel.follow(actions)),
+    exports.complete_through,
+  )
 
   events = activity.without_resends(exports.events)
   visitors = activity.by_visitor(events, exports.sessions)
@@ -49,8 +57,9 @@ pub fn assemble(funnel: Funnel, exports: Exports) -> Report {
   }
 }
 
-fn visitor_count(exports: Exports) -> Size {
-  activity.by_visitor(activity.without_resends(exports.events), exports.sessions).size
+// Only the claims use this.
+fn visitors_in(exports: Exports) -> Map<Visitor, List<Action>> {
+  activity.by_visitor(activity.without_resends(exports.events), exports.sessions)
 }
 
 // Gives the two largest units, rounded down.

@@ -103,6 +103,11 @@ pub fn count(funnel: Funnel, journeys: [Journey], complete_through: Moment) -> T
     }
   }
 
+  // Each journey is in exactly one week.
+  claim every journey in journeys {
+    result.weeks.count(week => week.monday == week_of(journey)) == 1
+  }
+
   cohorts = journeys.group_by(journey => week_of(journey))
   var weeks = cohorts.map((monday, cohort) => Week {
     monday,
