@@ -18,3 +18,21 @@
 5. An event that was sent twice counts once.
 6. A step only counts if it was taken in order and within the time limit.
 7. A download that fails part of the way never becomes a report.
+
+## Other rules
+- The exports are complete through the earliest time that any page of either gives, and never past
+  the moment when the run began.
+- An event from after that time still counts, so the counts of visitors whose deadlines are still
+  ahead can change in either direction.
+- A step exactly at the deadline counts, and steps at the same moment count as being in order.
+- A step can be listed twice, and then takes two events.
+- Events with the same id are one event. The copy with the earliest time is kept, or in a tie the
+  first to be received.
+- A session with no link is a visitor of its own.
+- An event with both a session and an account links the two, whether or not it's a step.
+- An event's empty session or account id counts as missing, and an event with neither is left out.
+  Any other malformed event, link or page fails the run, and so does a cursor that comes up twice.
+- The counts under "Left out" only cover events that are named after a step.
+- A week in which nobody started isn't listed.
+- A step that no event is named after gets a warning on standard error.
+- A page is tried up to five times, for up to a minute each, if its server is busy or unreachable.
