@@ -123,7 +123,6 @@ pub proof fn giving_up_is_final(
     after = funnel.path(eventually)
     paths_agree(funnel, known, before, eventually, after, before.size)
     prove not can_follow(funnel, known, before, before.size, after.get(before.size) else 0)
-    prove after.size == before.size
   }
 }
 
@@ -149,7 +148,5 @@ proof fn paths_agree(
     step = count - 1
     paths_agree(funnel, known, before, eventually, after, step)
     prove can_follow(funnel, eventually, after, step, before[step])
-    prove step < after.size and is_no_later(eventually, after[step], before[step])
-    prove can_follow(funnel, known, before, step, after[step])
   }
 }
