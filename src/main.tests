@@ -1,6 +1,7 @@
 // These tests run the real main against two fake servers, on a simulated network and clock. Each
 // begins on 2027-03-01.
 import json
+import random
 import time
 import server/scenarios {
   Behavior, CommandResult, FakeResponse, PeerRequest, Peers, peer_address, run_command, set_peer,
@@ -246,12 +247,7 @@ fn model_rows(label: Str, visitors: [List<Int>], complete_day: Int) -> List<Text
   lines
 }
 
-test "the table matches the model" (
-  events: List<Sent>,
-  links: List<(Device, Account)>,
-  events_day: Day,
-  links_day: Day,
-) {
+fn expect_model_table(events: [Sent], links: [(Device, Account)], events_day: Day, links_day: Day) {
   visitors = ["phone", "laptop", "kiosk", "ann", "bob"]
     .map(visitor => model_days_reached(visitor, events, links))
     .filter(days => not days.is_empty())
@@ -277,4 +273,29 @@ test "the table matches the model" (
     )
     expect rows(run_command("visit join pay --within {model_days}d")) == expected
   })
+}
+
+test "the table matches the model" (
+  events: List<Sent>,
+  links: List<(Device, Account)>,
+  events_day: Day,
+  links_day: Day,
+) {
+  expect_model_table(events, links, events_day, links_day)
+}
+
+// Generated lists are short, so their visitors seldom get far or land exactly on a deadline.
+test "the table matches the model on busy exports" {
+  var rng = random.new(each(0..40))
+  var events = List<Sent>()
+  for _ in 0..20 {
+    name = Name.all[rng.below(4)]
+    day = rng.below(10)
+    device = Device.all[rng.below(3)]
+    account = Account.all.get(rng.below(8))  // Most events are anonymous.
+    events.push(Sent { name, day, device, account, is_resent: rng.below(4) == 0 })
+  }
+
+  events_day = rng.below(10)
+  expect_model_table(events, [(:phone, :ann)], events_day, rng.below(10))
 }
