@@ -29,6 +29,7 @@ fn patient(take api: web.Client) -> web.Client {
     statuses: [429, 500, 502, 503, 504],
     first_delay: 1s,
     max_delay: 8s,
+    budget: false,  // A busy server's earlier pages would use up the tries of its later ones.
   }
 
   web.Client { ..api, timeout: 60s, retry }

@@ -51,3 +51,14 @@ test "the exports are complete as far as the slower one, and never into the futu
   exports = download_from(only_page("", now + events), only_page("", now + links))
   expect exports.complete_through == now + expected
 }
+
+// The budget runs out after half a minute of pages that each fail once. A simulated download can't
+// show that, since its waits have no jitter and are just too long.
+test "a page is tried again without asking the client's retry budget" {
+  var http = web.FakeHttp { replies: [web.reply(503), web.reply(200, "[7]")] }
+  api = patient(web.Client { site: web.site("https://exports.example") })
+  with Http = edit http {
+    expect api.get_json<List<Int>>("/numbers") == [7]
+    expect Http.count_try(is_retry: true) never called
+  }
+}

@@ -5,7 +5,7 @@ import random
 import time
 import server/scenarios {
   Behavior, CommandResult, FakeResponse, PeerRequest, Peers, peer_address, run_command, set_peer,
-  set_peer_behavior,
+  set_peer_behavior, start_command, wait,
 }
 
 with scenarios
@@ -31,17 +31,30 @@ fn Export.page(self, cursor: Str) -> FakeResponse {
   FakeResponse { body }
 }
 
-shared type FakeServers { events: Export = Export {}, links: Export = Export {} }
+shared type FakeServers {
+  events: Export = Export {},
+  links: Export = Export {},
+  // What to send in place of a page, by the request's number. Both servers count together, from 0.
+  failures: Map<Int, FakeResponse> = Map(),
+  requests: Int = 0,
+}
 
 fn FakeServers.publish(edit self, take events: Export, take links: Export) {
   @events = events
   @links = links
 }
 
+fn FakeServers.fail_requests(edit self, first: Int, count: Int, failure: FakeResponse) {
+  for number in first..first + count { @failures[number] = failure }
+}
+
 FakeServers is Peers {
   fn respond(edit self, request: PeerRequest) -> FakeResponse {
     // Each server gets its own token, and never the other's.
     expect request.header("authorization") == "Bearer {request.peer}-token"
+
+    @requests += 1
+    if @failures.get(@requests - 1) is some(failure) { return failure }
 
     cursor = request.query.get("cursor") else "0"
     match request.route {
@@ -88,6 +101,7 @@ fn rows(run: CommandResult) -> List<Text> {
     .map(line => line.words().list().join(" "))
 }
 
+// There are two pages of events, and then one of links.
 fn publish_ann() {
   visit = event(1, "visit", 0, "phone")
   Peers.publish(
@@ -157,6 +171,65 @@ test "a server that keeps failing gives no report" {
     run = run_command(two_steps)
     expect run.exit_code == 1 and run.stdout == ""
     expect run.stderr.contains("can't download the {export}")
+  })
+}
+
+test "any page is tried five times, and no more" {
+  page = each(0..3)
+  failure = each(
+    FakeResponse { status: 429 },
+    FakeResponse { status: 500 },
+    FakeResponse { status: 502 },
+    FakeResponse { status: 503 },
+    FakeResponse { status: 504 },
+    FakeResponse { status: 0 },  // The connection is dropped.
+    FakeResponse { delay_ms: 61_000 },
+  )
+  failed_tries = each(4, 5)
+  with_servers(() => {
+    publish_ann()
+    Peers.fail_requests(page, failed_tries, failure)
+    run = run_command(two_steps)
+    if failed_tries < 5 {
+      expect run.exit_code == 0 and run.stdout == report_on_ann.stdout
+    } else {
+      expect run.exit_code == 1 and run.stdout == "" and Peers.requests == page + 5
+    }
+  })
+}
+
+test "a page that's refused or malformed isn't tried again, or taken for the end" {
+  page = each(0..3)
+  failure =
+    each(FakeResponse { status: 401 }, FakeResponse { status: 404 }, FakeResponse { body: "" })
+  with_servers(() => {
+    publish_ann()
+    Peers.fail_requests(page, 1, failure)
+    run = run_command(two_steps)
+    expect run.exit_code == 1 and run.stdout == "" and Peers.requests == page + 1
+  })
+}
+
+test "a server that's down for a few seconds still gives the report" {
+  peer = each("analytics", "accounts")
+  with_servers(() => {
+    publish_ann()
+    set_peer(peer, :down)
+    run = start_command(two_steps)
+    wait(7s)
+    expect run.exit_code() is none
+
+    set_peer(peer, :ok)
+    expect run.wait_for_exit(1m) == 0 and run.stdout() == report_on_ann.stdout
+  })
+}
+
+test "a page may take almost a minute" {
+  peer = each("analytics", "accounts")
+  with_servers(() => {
+    publish_ann()
+    set_peer(peer, :slow(59s))
+    expect run_command(two_steps) == report_on_ann
   })
 }
 
