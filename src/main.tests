@@ -242,6 +242,16 @@ test "whatever fails, the report is right or there is none" {
   })
 }
 
+test "a report that can't be written exits with 3" {
+  with_servers(() => {
+    publish_ann()
+    run = start_command(two_steps)
+    run.close_output()
+    expect run.wait_for_exit(1m) == 3
+    expect run.stderr().starts_with("signup-funnel: the report is incomplete: ")
+  })
+}
+
 test "a bad command line or setting is refused" {
   (arguments, message) = each(
     ("visit --within 2d", "at least two steps"),
