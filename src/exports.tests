@@ -52,6 +52,46 @@ test "the exports are complete as far as the slower one, and never into the futu
   expect exports.complete_through == now + expected
 }
 
+// Both times are JSON values.
+fn download_with_times(event_time: Str, complete_through: Str) -> Exports {
+  rest = "\"next_cursor\": null, \"complete_through\": {complete_through}"
+  events_page = """
+    \{"items": [\{"id": "1", "name": "visit", "time": {event_time}\}], {rest}\}
+    """
+  download_from(events_page, "\{\"items\": [], {rest}\}")
+}
+
+test "a time with a UTC offset stands for the same moment everywhere" {
+  midnight = Moment.from_seconds(1_799_020_800)  // This starts 2027-01-04 in UTC.
+  (text, since_midnight) = each(
+    ("2027-01-04T00:00:00Z", 0h),
+    ("2027-01-04T00:00:00-00:00", 0h),
+    ("2027-01-04T00:00:00+01:00", -1h),
+    ("2027-01-04T00:00:00+05:45", -345m),
+    ("2027-01-04T00:00:00-03:30", 210m),
+    ("2027-01-04T00:00:00-00:30", 30m),
+    ("2027-01-04T14:00:00+14:00", 0h),
+    ("2027-01-03T16:00:00.000001999-08:00", 1us),
+  )
+  exports = download_with_times(json.quote(text), json.quote(text))
+  expect exports.events[0].action.time == midnight + since_midnight
+  expect exports.complete_through == midnight + since_midnight
+}
+
+test "a time that names no one moment is refused" {
+  good = `"2027-01-04T00:00:00Z"`
+  bad = each(
+    `"2027-01-04T00:00:00"`,
+    `"2027-01-04"`,
+    `"2027-02-30T00:00:00Z"`,
+    `"2027-01-04T00:00:00+24:00"`,
+    "1799020800",
+    "null",
+  )
+  expect download_with_times(bad, good) fails DownloadFailed { .. }
+  expect download_with_times(good, bad) fails DownloadFailed { .. }
+}
+
 // The budget runs out after half a minute of pages that each fail once. A simulated download can't
 // show that, since its waits have no jitter and are just too long.
 test "a page is tried again without asking the client's retry budget" {

@@ -67,11 +67,15 @@ FakeServers is Peers {
 
 with Peers = FakeServers {}
 
-fn event(id: Int, name: Str, at: Int, session: Str, account: Str = "") -> Text {
+fn stamped_event(id: Int, name: Str, stamp: Str, session: Str, account: Str = "") -> Text {
   """
-    \{"id": "{id}", "name": "{name}", "time": "{hour(at)}",
+    \{"id": "{id}", "name": "{name}", "time": "{stamp}",
     "session_id": "{session}", "account_id": "{account}"\}
     """
+}
+
+fn event(id: Int, name: Str, at: Int, session: Str, account: Str = "") -> Text {
+  stamped_event(id, name, "{hour(at)}", session, account)
 }
 
 fn link(session: Str, account: Str) -> Text {
@@ -143,6 +147,36 @@ test "nobody gives up while either export is behind, however long ago their dead
       Export { items, complete_hour: events_hour },
       Export { complete_hour: links_hour },
     )
+    expect rows(run_command(two_steps))[1] == row
+  })
+}
+
+test "a visitor's week is the one in UTC, whatever the date was where they were" {
+  (stamp, monday) = each(
+    ("2027-01-04T00:59:59.999999+01:00", "2026-12-28"),
+    ("2027-01-04T01:00:00+01:00", "2027-01-04"),
+    ("2027-01-03T15:59:59.999999-08:00", "2026-12-28"),
+    ("2027-01-03T16:00:00-08:00", "2027-01-04"),
+  )
+  with_servers(() => {
+    Peers.publish(Export { items: [stamped_event(1, "visit", stamp, "phone")] }, Export {})
+    expect rows(run_command(two_steps))[0] == "{monday} visit 1 - - -"
+  })
+}
+
+test "order and deadlines go by moments, and not by what the clocks read" {
+  // The visit is at 00:00 UTC on the 4th, so its deadline is at hour 48, or 00:00 UTC on the 6th.
+  visit = stamped_event(1, "visit", "2027-01-04T05:30:00+05:30", "phone")
+  (joined, complete_hour, row) = each(
+    ("2027-01-06T09:00:00+09:00", 48, "join 1 0 0 2d 0h"),
+    ("2027-01-05T16:00:00.000001-08:00", 48, "join 0 1 0 -"),
+    ("2027-01-05T16:00:00.000001-08:00", 47, "join 0 0 1 -"),
+    ("2027-01-03T16:10:00-08:00", 48, "join 1 0 0 10m 0s"),
+    ("2027-01-04T08:59:59+09:00", 48, "join 0 1 0 -"),
+  )
+  with_servers(() => {
+    items: List<Text> = [visit, stamped_event(2, "join", joined, "phone")]
+    Peers.publish(Export { items, complete_hour }, Export { complete_hour })
     expect rows(run_command(two_steps))[1] == row
   })
 }
