@@ -5,6 +5,11 @@ import ./identity { Id, Sessions, Visitor }
 // `sender` is none if the event names neither a session nor an account.
 pub data Event { id: Id, sender: Visitor?, action: Action }
 
+// The first to be received of the copies that have this event's id and time.
+pub spec fn first_copy(received: [Event], event: Event) -> Event? {
+  received.first_where(other => other.id == event.id and other.action.time == event.action.time)
+}
+
 // Keeps one copy of each event, by its id. It's the earliest, since a sender may stamp a retry with
 // a new time.
 pub fn without_resends(received: [Event]) -> List<Event> {
@@ -18,6 +23,9 @@ pub fn without_resends(received: [Event]) -> List<Event> {
       kept.id == event.id and kept.action.time <= event.action.time
     }
   }
+
+  // A tie goes to the first that was received, however the copies differ.
+  claim every kept in result { first_copy(received, kept) == kept }
 
   var by_id = Map<Text, Event>()
   for event in received {

@@ -11,6 +11,18 @@ test "a resent event counts once, at its earliest time" {
   expect without_resends([restamped, original, another, original, restamped]) == [original, another]
 }
 
+test "a tie between copies that differ goes to the first that was received" {
+  original = event("1", :account("ann"), "invite", 1)
+  altered = each(
+    event("1", :account("bob"), "invite", 1),
+    event("1", none, "invite", 1),
+    event("1", :account("ann"), "pay", 1),
+  )
+  restamped = event("1", :account("ann"), "invite", 5)
+  expect without_resends([original, altered]) == [original]
+  expect without_resends([restamped, altered, original]) == [altered]
+}
+
 test "a visitor's devices are joined, and a shared one joins nobody" {
   var sessions = Sessions()
   for (session_id, account_id) in [("phone", "ann"), ("kiosk", "ann"), ("kiosk", "bob")] {
