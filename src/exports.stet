@@ -59,8 +59,29 @@ fn ExportedEvent.link(self) -> Link? {
   Link { session_id: try given(@session_id), account_id: try given(@account_id) }
 }
 
-pub fn Servers.download(self, steps: [Text]) -> Exports {
-  started = Clock.now()
+pub fn Servers.download(self, steps: [Text], started: Moment) -> Exports {
+  // The exports are never taken to be more complete than any page of either says, or past
+  // `started`.
+  claim if succeeds {
+    paging.every_page_covers<ExportedEvent>(result.complete_through)
+      and paging.every_page_covers<Link>(result.complete_through)
+      and result.complete_through <= started
+  }
+
+  // They're taken to be as complete as that allows, or nobody would ever have to give up.
+  claim if succeeds {
+    paging.any_page_stops_at<ExportedEvent>(result.complete_through)
+      or paging.any_page_stops_at<Link>(result.complete_through)
+      or result.complete_through == started
+  }
+
+  // A download that stops part of the way fails.
+  claim if succeeds {
+    web.Client.get_json never failed
+      and paging.was_read_to_end<ExportedEvent>()
+      and paging.was_read_to_end<Link>()
+  }
+
   var events = List<Event>(), sessions = Sessions()
   events_through = paging.each_item<ExportedEvent>(@analytics, "/events", event => {
     if event.link() is some(link) { sessions.add(link) }

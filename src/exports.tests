@@ -8,7 +8,7 @@ fn download_from(events_page: Str, links_page: Str) -> Exports {
   var http = web.FakeHttp { replies: [web.reply(200, events_page), web.reply(200, links_page)] }
   api = web.Client { site: web.site("https://exports.example") }
   with Http = edit http {
-    Servers { analytics: copy api, accounts: api }.download(["visit", "join"])
+    Servers { analytics: copy api, accounts: api }.download(["visit", "join"], Clock.now())
   }
 }
 

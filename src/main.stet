@@ -22,7 +22,7 @@ fn main() -> u8 {
 
   options = cli.read<Options>("signup-funnel") catch e { return cli.report(e) }
   servers = Servers.from_env() catch e { return io.report(2, "signup-funnel: {e}") }
-  downloaded = servers.download(options.steps) catch e {
+  downloaded = servers.download(options.steps, Clock.now()) catch e {
     return io.report(1, "signup-funnel: {e.message}")
   }
 

@@ -151,6 +151,15 @@ test "nobody gives up while either export is behind, however long ago their dead
   })
 }
 
+test "nobody gives up at a deadline that passes during the download" {
+  with_servers(() => {
+    visit = stamped_event(1, "visit", "{Clock.now() + 10s - 48h}", "phone")
+    Peers.publish(Export { items: [visit], complete_hour: 9999 }, Export { complete_hour: 9999 })
+    set_peer("analytics", :slow(30s))
+    expect rows(run_command(two_steps))[1] == "join 0 0 1 -"
+  })
+}
+
 test "a visitor's week is the one in UTC, whatever the date was where they were" {
   (stamp, monday) = each(
     ("2027-01-04T00:59:59.999999+01:00", "2026-12-28"),
