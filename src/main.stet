@@ -16,9 +16,23 @@ data Options {
 
 Options is cli.Cli { steps as "STEP", within as "--within DURATION" }
 
+fn Options.funnel(self) -> Funnel { Funnel { steps: @steps, time_limit: @within } }
+
 fn main() -> u8 {
   // A download that fails never becomes a report.
   claim before io.write_stdout(_) { Servers.download returned _ }
+
+  // What's printed is the report on that download, for the funnel that was asked for.
+  claim before io.write_stdout(text) {
+    any cli.read<Options> returned options {
+      any Servers.download(_, steps, _) returned downloaded {
+        steps == options.steps and text == report.assemble(options.funnel(), downloaded).text()
+      }
+    }
+  }
+
+  // There's no other way to print one. The two from cli only print the help.
+  claim never uses Stdout except [io.write_stdout, cli.read, cli.report]
 
   options = cli.read<Options>("signup-funnel") catch e { return cli.report(e) }
   servers = Servers.from_env() catch e { return io.report(2, "signup-funnel: {e}") }
@@ -26,8 +40,7 @@ fn main() -> u8 {
     return io.report(1, "signup-funnel: {e.message}")
   }
 
-  assembled =
-    report.assemble(Funnel { steps: options.steps, time_limit: options.within }, downloaded)
+  assembled = report.assemble(options.funnel(), downloaded)
   for step in assembled.unseen_steps {
     Log.line("signup-funnel: no event is named {step}, so check its spelling")
   }

@@ -36,6 +36,8 @@ pub fn assemble(funnel: Funnel, exports: Exports) -> Report {
     exports.complete_through,
   )
 
+  claim result.complete_through == exports.complete_through and result.funnel == funnel
+
   events = activity.without_resends(exports.events)
   visitors = activity.by_visitor(events, exports.sessions)
   journeys = visitors.filter_map((_, actions) => funnel.follow(actions))
