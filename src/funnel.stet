@@ -1,4 +1,5 @@
 // Follows one visitor through the chosen steps, in order and within the time limit.
+part proofs/funnel
 
 // A name may be there twice, as for a second project. It then takes two actions.
 pub type Steps = List<Text> where it.size >= 2, "needs at least two steps"
@@ -117,36 +118,42 @@ pub proof fn giving_up_is_final(
     funnel.follow(eventually) == journey
   }
 
-  if funnel.follow(known) is some(journey)
-      and funnel.outcome(journey, complete_through) is :gave_up {
-    before = funnel.path(known)
-    after = funnel.path(eventually)
-    paths_agree(funnel, known, before, eventually, after, before.size)
-    prove not can_follow(funnel, known, before, before.size, after.get(before.size) else 0)
+  prove eventually == known + eventually[known.size..]
+  prove same_through(known, eventually, complete_through)
+
+  journey_is_settled(funnel, known, eventually, complete_through)
+}
+
+// Both have the same actions up to `moment`, equally often and in any order.
+pub spec fn same_through(a: [Action], b: [Action], moment: Moment) -> Bool {
+  every action: Action {
+    action.time > moment or a.count_of(action) == b.count_of(action)
   }
 }
 
-// Actions that come after a visitor's deadline don't change the first `count` steps of their path.
-proof fn paths_agree(
+// Once the export is complete through a visitor's deadline, their journey doesn't depend on the
+// order of their actions, or on later ones that come or go.
+pub proof fn journey_is_settled(
   funnel: Funnel,
   known: [Action],
-  before: [Int],
   eventually: [Action],
-  after: [Int],
-  count: Int,
+  complete_through: Moment,
 ) {
-  require is_earliest_path(funnel, known, before), is_earliest_path(funnel, eventually, after)
-  require 0 <= count <= before.size, before.size > 0, known.size <= eventually.size
-  require every at in 0..known.size { eventually[at] == known[at] }
-  require every at in known.size..eventually.size {
-    eventually[at].time - known[before[0]].time > funnel.time_limit
+  require same_through(known, eventually, complete_through)
+  claim if funnel.follow(known) is some(journey)
+      and complete_through - journey.times[0] >= funnel.time_limit {
+    funnel.follow(eventually) == journey
   }
 
-  claim count <= after.size and every step in 0..count { after[step] == before[step] }
+  if funnel.follow(known) is some(journey)
+      and complete_through - journey.times[0] >= funnel.time_limit {
+    before = funnel.path(known)
+    after = funnel.path(eventually)
+    paths_agree(funnel, known, before, eventually, after, complete_through, before.size)
+    if after.size > before.size {
+      keeps_up(funnel, eventually, after, known, before, before.size)
+    }
 
-  if count > 0 {
-    step = count - 1
-    paths_agree(funnel, known, before, eventually, after, step)
-    prove can_follow(funnel, eventually, after, step, before[step])
+    prove after.size == before.size
   }
 }
