@@ -1,4 +1,6 @@
 // Removes resent events, and joins the rest into each visitor's activity.
+part proofs/activity
+
 import ./funnel { Action }
 import ./identity { Id, Sessions, Visitor }
 
@@ -55,4 +57,47 @@ pub fn by_visitor(events: [Event], sessions: Sessions) -> Map<Visitor, List<Acti
   }
 
   activity
+}
+
+// Both have the same events up to `moment`, in any order and however often they were resent. Where
+// copies that differ have the same time, the same one is first.
+pub spec fn same_events_through(a: [Event], b: [Event], moment: Moment) -> Bool {
+  every event: Event {
+    event.action.time > moment or first_copy(a, event) == first_copy(b, event)
+  }
+}
+
+// That's so if all that's added, anywhere in the list, is from after `moment`.
+pub proof fn late_events_leave_the_rest(known: [Event], eventually: [Event], moment: Moment) {
+  require known.filter(event => event.action.time <= moment)
+    == eventually.filter(event => event.action.time <= moment)
+  claim same_events_through(known, eventually, moment)
+
+  prove every event: Event {
+    if event.action.time <= moment { first_copy(known, event) == first_copy(eventually, event) }
+  } by {
+    first_copy_is_not_late(known, event, moment)
+    first_copy_is_not_late(eventually, event, moment)
+  }
+}
+
+// No later event or restamped resend changes what's kept up to `moment`.
+pub proof fn kept_events_are_settled(known: [Event], eventually: [Event], moment: Moment) {
+  require same_events_through(known, eventually, moment)
+  claim is_permutation(
+    without_resends(known).filter(event => event.action.time <= moment),
+    without_resends(eventually).filter(event => event.action.time <= moment),
+  )
+
+  before = without_resends(known)
+  after = without_resends(eventually)
+  stays_kept(known, eventually, moment)
+  stays_kept(eventually, known, moment)
+  prove every event: Event {
+    before.filter(each => each.action.time <= moment).count_of(event)
+      == after.filter(each => each.action.time <= moment).count_of(event)
+  } by {
+    counts_once(before, event, moment)
+    counts_once(after, event, moment)
+  }
 }
