@@ -160,6 +160,27 @@ test "nobody gives up at a deadline that passes during the download" {
   })
 }
 
+test "someone who gave up only gets further if a link finds them an earlier event" {
+  (arrived, row) = each(
+    (event(3, "join", 49, "phone"), "join 0 1 0 -"),
+    (event(3, "join", 49, "phone", "bob"), "join 0 1 0 -"),  // They sign up too late.
+    (event(1, "visit", 200, "phone"), "join 0 1 0 -"),       // Their visit is restamped.
+    (event(1, "visit", 49, "laptop"), "join 0 1 0 -"),
+    (event(3, "scroll", 49, "phone", "ann"), "join 1 0 0 5h 0m"),  // They were Ann all along.
+  )
+  position = each(0..=2)
+  with_servers(() => {
+    var items: List<Text> = [event(1, "visit", 0, "phone"), event(2, "join", 5, "", "ann")]
+    Peers.publish(Export { items, complete_hour: 48 }, Export { complete_hour: 48 })
+    expect rows(run_command(two_steps))[1] == "join 0 1 0 -"
+
+    items.insert(position, arrived)
+    Peers.publish(Export { items, complete_hour: 200 }, Export { complete_hour: 200 })
+    expect rows(run_command(two_steps))
+      == ["2027-01-04 visit 1 - - -", row, "All weeks visit 1 - - -", row]
+  })
+}
+
 test "a visitor's week is the one in UTC, whatever the date was where they were" {
   (stamp, monday) = each(
     ("2027-01-04T00:59:59.999999+01:00", "2026-12-28"),

@@ -1,10 +1,12 @@
 // Assembles the downloaded exports into a report, and lays it out as text.
+part proofs/report
+
 import time
 import unicode
-import ./activity
+import ./activity { Event }
 import ./exports { Exports }
-import ./funnel { Action, Funnel }
-import ./identity { Visitor }
+import ./funnel { Action, Funnel, journey_is_settled, same_through }
+import ./identity { Sessions, Visitor }
 import ./tally { StepCounts, Tally }
 
 pub data Report {
@@ -62,6 +64,50 @@ pub fn assemble(funnel: Funnel, exports: Exports) -> Report {
 // Only the claims use this.
 fn visitors_in(exports: Exports) -> Map<Visitor, List<Action>> {
   activity.by_visitor(activity.without_resends(exports.events), exports.sessions)
+}
+
+// Nobody who was said to give up gets any further in a later export, unless a new link changes
+// which of the earlier events are theirs. `successor` is the same visitor, or an account that
+// they've signed up for since.
+pub proof fn giving_up_outlasts_growth(
+  funnel: Funnel,
+  known: Exports,
+  visitor: Visitor,
+  eventually: Exports,
+  successor: Visitor,
+) {
+  require activity.same_events_through(known.events, eventually.events, known.complete_through)
+  require every event in known.events {
+    was_theirs = event.visitor(known.sessions) == visitor
+    is_theirs = event.visitor(eventually.sessions) == successor
+    event.action.time > known.complete_through or is_theirs == was_theirs
+  }
+
+  claim if visitors_in(known).get(visitor) is some(actions)
+      and funnel.follow(actions) is some(journey)
+      and funnel.outcome(journey, known.complete_through) is :gave_up {
+    visitors_in(eventually).get(successor) is some(later) and funnel.follow(later) == journey
+  }
+
+  if visitors_in(known) returns visitors
+      and visitors_in(eventually) returns later_visitors
+      and visitors.get(visitor) is some(actions) {
+    moment = known.complete_through
+    before = activity.without_resends(known.events)
+    after = activity.without_resends(eventually.events)
+    activity.kept_events_are_settled(known.events, eventually.events, moment)
+    actions_are_settled(
+      before, known.sessions, visitor, after, eventually.sessions, successor, moment,
+    )
+    prove actions == actions_of(before, known.sessions, visitor)
+    if later_visitors.get(successor) is some(later) {
+      prove later == actions_of(after, eventually.sessions, successor)
+      journey_is_settled(funnel, actions, later, moment)
+    } else {
+      prove actions_of(after, eventually.sessions, successor).size == 0
+      journey_is_settled(funnel, actions, [], moment)
+    }
+  }
 }
 
 // Gives the two largest units, rounded down.
