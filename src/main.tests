@@ -17,7 +17,8 @@ fn hour(n: Int) -> Moment {
   time.Date { year: 2027, month: 1, day: 4 }.start_of_day() + 1h * n
 }
 
-data Export { items: List<Text> = [], complete_hour: Int = 0 }
+// The first pages are complete through their `page_hours`, and any others through `complete_hour`.
+data Export { items: List<Text> = [], page_hours: List<Int> = [], complete_hour: Int = 0 }
 
 // A page has two items, and its cursor has characters that a URL has to escape.
 fn Export.page(self, cursor: Str) -> FakeResponse {
@@ -26,7 +27,7 @@ fn Export.page(self, cursor: Str) -> FakeResponse {
   next = if end < @items.size { json.quote("a+b/&={end}") } else { "null" }
   body = """
     \{"items": [{@items[start..end].join(",")}], "next_cursor": {next},
-    "complete_through": "{hour(@complete_hour)}"\}
+    "complete_through": "{hour(@page_hours.get(start / 2) else @complete_hour)}"\}
     """
   FakeResponse { body }
 }
@@ -336,33 +337,69 @@ type Name = visit | join | pay | scroll
 type Device = phone | laptop | kiosk
 type Account = ann | bob
 type Day = Int where 0 <= it <= 9
+type EventId = Int where 0 <= it <= 99
+type UtcOffset = Int where -12 <= it <= 14
 
-data Sent { name: Name, day: Day, device: Device, account: Account?, is_resent: Bool }
+// One copy of an event, at the start of a day in UTC. Copies with the same id may differ in any
+// way.
+data Sent {
+  id: EventId,
+  name: Name,
+  day: Day,
+  offset: UtcOffset,
+  device: Device?,
+  account: Account?,
+}
+
+// How far an export's first pages say that it's complete, and how far any others do.
+data Complete { first_pages: List<Day>, other_pages: Day }
+
+data History {
+  received: List<Sent>,
+  links: List<(Device, Account)>,
+  events_through: Complete,
+  links_through: Complete,
+}
 
 const model_steps: [Name] = [:visit, :join, :pay]
 const model_days = 3
 
-fn model_owner(event: Sent, events: [Sent], links: [(Device, Account)]) -> Text? {
+fn model_complete_day(complete: Complete, items: Int) -> Int {
+  pages = max(1, items.ceil_div(2))
+  List
+    .filled_by(pages, page => complete.first_pages.get(page) else complete.other_pages)
+    .sorted()[0]
+}
+
+// Returns the copies that count. The sort leaves those of one day in the order received.
+fn model_kept(history: History) -> List<Sent> {
+  var kept = List<Sent>()
+  for event in history.received.sorted_by(event => event.day) {
+    if model_steps.has(event.name) and kept.all(other => other.id != event.id) { kept.push(event) }
+  }
+
+  kept
+}
+
+fn model_owner(event: Sent, history: History) -> Text? {
   if event.account is some(account) { return account.name }
+  device = try event.device
   users = Account.all.filter(
-    account => links.has((event.device, account))
-      or events.any(other => other.device == event.device and other.account == account)
+    account => history.links.has((device, account))
+      or history.received.any(other => other.device == device and other.account == account)
   )
   match users {
-    [] => event.device.name
+    [] => device.name
     [account] => account.name
     else => none
   }
 }
 
-// Returns the day of each step that a visitor reached.
-fn model_days_reached(visitor: Str, events: [Sent], links: [(Device, Account)]) -> List<Int> {
+// Returns the day of each step that a visitor reached with their own events.
+fn model_days_reached(events: [Sent]) -> List<Int> {
   var days = List<Int>()
   for event in events.sorted_by(event => (event.day, model_steps.find(event.name) else 0)) {
-    if model_owner(event, events, links) != visitor or event.name != model_steps.get(days.size) {
-      continue
-    }
-
+    if event.name != model_steps.get(days.size) { continue }
     if days.is_empty() or event.day <= days[0] + model_days { days.push(event.day) }
   }
 
@@ -394,55 +431,101 @@ fn model_rows(label: Str, visitors: [List<Int>], complete_day: Int) -> List<Text
   lines
 }
 
-fn expect_model_table(events: [Sent], links: [(Device, Account)], events_day: Day, links_day: Day) {
-  visitors = ["phone", "laptop", "kiosk", "ann", "bob"]
-    .map(visitor => model_days_reached(visitor, events, links))
-    .filter(days => not days.is_empty())
-  complete_day = min(events_day, links_day)
-  expected = model_rows("2027-01-04", visitors.filter(days => days[0] < 7), complete_day)
-    + model_rows("2027-01-11", visitors.filter(days => days[0] >= 7), complete_day)
-    + model_rows("All weeks", visitors, complete_day)
+fn model_left_out(history: History, never_started: Int) -> List<Text> {
+  kept = model_kept(history)
+  unowned = kept.filter(event => model_owner(event, history) is none)
+  reasons: [(Str, Int)] = [
+    ("Resent events", history.received.count(event => model_steps.has(event.name)) - kept.size),
+    ("Anonymous events on shared devices", unowned.count(event => event.device is not none)),
+    ("Events with no session or account", unowned.count(event => event.device is none)),
+    ("Visitors who never took the first step", never_started),
+  ]
+  reasons.filter(reason => reason.1 > 0).map(((label, count)) => "  {label}: {count}\n")
+}
 
-  var items = List<Text>()
-  for id, sent in events {
-    item = event(id, sent.name.name, sent.day * 24, sent.device.name, sent.account?.name else "")
-    if sent.is_resent { items.insert(0, item) }
-    items.push(item)
-  }
+fn Sent.item(self) -> Text {
+  local_time = time.Timestamp.of(hour(@day * 24 + @offset)).format_fixed(0)
+  sign = if @offset < 0 { "-" } else { "+" }
+  stamp = local_time.replace("Z", "{sign}{@offset.abs().zero_pad(2)}:00")
+  stamped_event(@id, @name.name, stamp, @device?.name else "", @account?.name else "")
+}
+
+fn Complete.export(self, take items: List<Text>) -> Export {
+  Export { items, page_hours: @first_pages.map(day => day * 24), complete_hour: @other_pages * 24 }
+}
+
+fn expect_model_report(history: History) {
+  kept = model_kept(history)
+  visitors = ["phone", "laptop", "kiosk", "ann", "bob"]
+    .map(visitor => kept.filter(event => model_owner(event, history) == visitor))
+    .filter(events => not events.is_empty())
+    .map(events => model_days_reached(events))
+  starters = visitors.filter(days => not days.is_empty())
+  complete_day = min(
+    model_complete_day(history.events_through, history.received.size),
+    model_complete_day(history.links_through, history.links.size),
+  )
+  heading = "The exports are complete through 2027-01-{(4 + complete_day).zero_pad(2)}T00:00:00Z."
+  expected_rows = model_rows("2027-01-04", starters.filter(days => days[0] < 7), complete_day)
+    + model_rows("2027-01-11", starters.filter(days => days[0] >= 7), complete_day)
+    + model_rows("All weeks", starters, complete_day)
+  left_out = model_left_out(history, visitors.size - starters.size)
+  warnings = model_steps
+    .filter(step => kept.all(event => event.name != step))
+    .map(step => "signup-funnel: no event is named {step.name}, so check its spelling\n")
 
   with_servers(() => {
     Peers.publish(
-      Export { items, complete_hour: events_day * 24 },
-      Export {
-        items: links.map(pair => link(pair.0.name, pair.1.name)),
-        complete_hour: links_day * 24,
-      },
+      history.events_through.export(history.received.map(sent => sent.item())),
+      history.links_through.export(history.links.map(pair => link(pair.0.name, pair.1.name))),
     )
-    expect rows(run_command("visit join pay --within {model_days}d")) == expected
+    run = run_command("visit join pay --within {model_days}d")
+    expect rows(run) == expected_rows
+    expect run.stdout.lines()[0] == heading
+    expect (run.stdout.cut_text("Left out\n").1 else "") == left_out.join("")
+    expect run.stderr == warnings.join("")
   })
 }
 
-test "the table matches the model" (
-  events: List<Sent>,
-  links: List<(Device, Account)>,
-  events_day: Day,
-  links_day: Day,
-) {
-  expect_model_table(events, links, events_day, links_day)
+test "the report matches the model" (history: History) { expect_model_report(history) }
+
+fn random_event(edit rng: random.Rng, id: EventId) -> Sent {
+  name = Name.all[rng.below(4)]
+  day = rng.below(10)
+  offset = rng.below(27) - 12
+  device = Device.all.get(rng.below(10) / 3)  // One in ten has no session.
+  account = Account.all.get(rng.below(10))    // Most events are anonymous.
+  Sent { id, name, day, offset, device, account }
+}
+
+// It's an exact copy, or only has another time, or has the same time and may differ in the rest.
+fn random_resend(edit rng: random.Rng, original: Sent) -> Sent {
+  other = random_event(edit rng, original.id)
+  [original, Sent { ..original, day: other.day }, Sent { ..other, day: original.day }][rng.below(3)]
+}
+
+// One page, anywhere in the export, is behind the others.
+fn random_complete(edit rng: random.Rng, items: Int) -> Complete {
+  var first_pages = List<Day>.filled(rng.below(items.ceil_div(2)), 9)
+  first_pages.push(rng.below(10))
+  Complete { first_pages, other_pages: 9 }
 }
 
 // Generated lists are short, so their visitors seldom get far or land exactly on a deadline.
-test "the table matches the model on busy exports" {
-  var rng = random.new(each(0..40))
-  var events = List<Sent>()
-  for _ in 0..20 {
-    name = Name.all[rng.below(4)]
-    day = rng.below(10)
-    device = Device.all[rng.below(3)]
-    account = Account.all.get(rng.below(8))  // Most events are anonymous.
-    events.push(Sent { name, day, device, account, is_resent: rng.below(4) == 0 })
+test "the report matches the model on busy exports" {
+  var rng = random.new(each(0..60))
+  var received = List<Sent>()
+  for id in 0..20 {
+    original = random_event(edit rng, id)
+    received.push(original)
+    if rng.below(3) == 0 {
+      resend = random_resend(edit rng, original)
+      received.insert(rng.below(2) * received.size, resend)
+    }
   }
 
-  events_day = rng.below(10)
-  expect_model_table(events, [(:phone, :ann)], events_day, rng.below(10))
+  links = List.filled(1 + rng.below(5), (Device.phone, Account.ann))
+  events_through = random_complete(edit rng, received.size)
+  links_through = random_complete(edit rng, links.size)
+  expect_model_report(History { received, links, events_through, links_through })
 }
