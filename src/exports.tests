@@ -45,6 +45,21 @@ test "a link to an empty account is refused" {
   expect download_items([], `{"session_id": "phone", "account_id": ""}`) fails DownloadFailed { .. }
 }
 
+test "a malformed event is refused, whether or not it's a step" {
+  good = event(each("visit", "scroll"), `"session_id": "phone", "account_id": "ann"`)
+  (part, damaged) = each(
+    (`"id"`, `"other"`),
+    (`"name"`, `"other"`),
+    (`"time"`, `"other"`),
+    (`"1"`, `""`),
+    (`"1"`, "1"),
+    (`"phone"`, "7"),
+    (`"ann"`, "7"),
+  )
+  expect download_items([good]) succeeds
+  expect download_items([good, good.replace(part, damaged)]) fails DownloadFailed { .. }
+}
+
 test "the exports are complete as far as the slower one, and never into the future" {
   now = Clock.now()
   (events, links, expected) = each((-2h, -1h, -2h), (-1h, -2h, -2h), (1h, 2h, 0h))
