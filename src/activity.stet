@@ -77,7 +77,7 @@ pub proof fn late_events_leave_the_rest(known: [Event], eventually: [Event], mom
     if event.action.time <= moment { first_copy(known, event) == first_copy(eventually, event) }
   } by {
     first_copy_is_not_late(known, event, moment)
-    first_copy_is_not_late(eventually, event, moment)
+    first_copy_is_not_late(eventually, event, moment)  // So both are in the part that's the same.
   }
 }
 

@@ -118,9 +118,6 @@ pub proof fn giving_up_is_final(
     funnel.follow(eventually) == journey
   }
 
-  prove eventually == known + eventually[known.size..]
-  prove same_through(known, eventually, complete_through)
-
   journey_is_settled(funnel, known, eventually, complete_through)
 }
 
@@ -153,7 +150,5 @@ pub proof fn journey_is_settled(
     if after.size > before.size {
       keeps_up(funnel, eventually, after, known, before, before.size)
     }
-
-    prove after.size == before.size
   }
 }

@@ -99,9 +99,7 @@ pub proof fn giving_up_outlasts_growth(
     actions_are_settled(
       before, known.sessions, visitor, after, eventually.sessions, successor, moment,
     )
-    prove actions == actions_of(before, known.sessions, visitor)
     if later_visitors.get(successor) is some(later) {
-      prove later == actions_of(after, eventually.sessions, successor)
       journey_is_settled(funnel, actions, later, moment)
     } else {
       prove actions_of(after, eventually.sessions, successor).size == 0

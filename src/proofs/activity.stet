@@ -16,14 +16,10 @@ proof fn stays_kept(a: [Event], b: [Event], moment: Moment) {
   claim every event in without_resends(a) {
     if event.action.time <= moment { without_resends(b).has(event) }
   } by {
-    prove first_copy(b, event) == event
-    prove b.has(event)
     if without_resends(b).first_where(kept => kept.id == event.id) is some(rival) {
-      prove rival.action.time <= event.action.time
-      prove first_copy(a, rival) == rival
-      prove a.has(rival)
-      prove rival.action.time == event.action.time
-      prove first_copy(a, rival) == first_copy(a, event)
+      prove rival.action.time <= event.action.time  // `b` has the event, and keeps the earliest.
+      prove rival.action.time == event.action.time  // `a` has the rival, and does the same.
+      prove first_copy(a, rival) == first_copy(a, event)  // Both break that tie alike.
     }
   }
 }

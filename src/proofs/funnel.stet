@@ -49,13 +49,9 @@ proof fn keeps_up(
   used_or_unused(a, a_path[..step], action)
   used_or_unused(b, b_path[..step], action)
   used_alike(a, a_path, b, b_path, step, action)
-  prove not a_path[..step].has(a_path[step])
   prove range_list(0, a.size)[a_path[step]] == a_path[step]
   prove unused_copies(a, a_path[..step], action) > 0
   prove any spare in 0..b.size { b[spare] == action and not b_path[..step].has(spare) }
-  prove any spare in 0..b.size {
-    b[spare] == action and can_follow(funnel, b, b_path, step, spare)
-  }
 }
 
 spec fn used_copies(actions: [Action], path: [Int], action: Action) -> Int {
@@ -94,10 +90,5 @@ proof fn used_or_unused(actions: [Action], path: [Int], action: Action) {
       at => actions.get(at) == action and not earlier.has(at),
       at => actions.get(at) == action and not path.has(at),
     )
-  } else {
-    prove every size in 0..=actions.size {
-      range_list(0, size).count(at => actions.get(at) == action and not path.has(at))
-        == actions[..size].count_of(action)
-    }
   }
 }
