@@ -9,6 +9,12 @@
   An account gets no credit for a step that it only took signed out on such a device.
 - **Does a visitor who comes back get a new deadline?** No. The funnel is about newcomers, so the
   time limit runs from the first time that they ever took the first step.
+- **Can a later link undo giving up?** Yes. A link applies to all of its session's history, and a
+  later signed-in event is a link too. So it can find a visitor an earlier step, or show that their
+  device was shared, and an old week's counts then change.
+- **Can a resend have another name?** Events that aren't named after a step are dropped before
+  resends are looked for. So a copy that's a step counts even if an earlier copy isn't one. Noticing
+  that would mean holding the id of every event in the export.
 
 ## Rules that must always hold
 1. Each visitor counts at most once per step.
@@ -24,6 +30,7 @@
   the moment when the run began.
 - An event from after that time still counts, so the counts of visitors whose deadlines are still
   ahead can change in either direction.
+- A time needs a UTC offset or Z, and is rounded down to the microsecond.
 - A step exactly at the deadline counts, and steps at the same moment count as being in order.
 - A step can be listed twice, and then takes two events.
 - Events with the same id are one event. The copy with the earliest time is kept, or in a tie the
@@ -36,3 +43,4 @@
 - A week in which nobody started isn't listed.
 - A step that no event is named after gets a warning on standard error.
 - A page is tried up to five times, for up to a minute each, if its server is busy or unreachable.
+  Busy means 429, 500, 502, 503 or 504. Each page gets all five, however many the others took.

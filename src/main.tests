@@ -212,6 +212,14 @@ test "order and deadlines go by moments, and not by what the clocks read" {
   })
 }
 
+test "a copy that isn't named after a step doesn't displace one that is" {
+  with_servers(() => {
+    items: List<Text> = [event(1, "scroll", 0, "phone"), event(1, "visit", 1, "phone")]
+    Peers.publish(Export { items }, Export {})
+    expect rows(run_command(two_steps))[0] == "2027-01-04 visit 1 - - -"
+  })
+}
+
 test "a step that no event has gets a warning" {
   with_servers(() => {
     publish_ann()
