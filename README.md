@@ -61,22 +61,40 @@ and ten million about 15 seconds and 4 GB. NOTES.md has the finer rules, such as
 
 ## What's proved
 
+The proofs about counting start from the events and links that the download hands over.
+
 - Each visitor is in at most one week, and counts at most once per step.
 - No step has more visitors than the one before it, and everyone who reached a step is in just one
   of the next step's three columns.
-- Nobody is counted as giving up unless the exports are complete through their deadline, and none
-  of that visitor's later events could take them further. A later link can still change whose
-  events are whose.
+- Nobody is counted as giving up unless the exports are complete through their deadline. They're
+  taken to be complete through the earliest time on any page that was read, or the start of the run
+  if that's earlier.
+- Someone who gave up has the same steps, at the same times, in any later export. It may be in
+  another order, and have new events and restamped resends. This needs three things: the server
+  kept its promise of `complete_through`, copies that differ but have the same time still have the
+  same one first, and no new link changes which of the earlier events are that visitor's. A later
+  signed-in event is a link too.
 - An account's events are never credited to anyone else, and a session's anonymous events only go
   to an account if no other account is linked to that session.
-- Exactly one copy of each event is kept.
+- Of an event's copies that are named after a step, exactly one is kept. It's the earliest, or in a
+  tie the first received.
 - Each step is a separate event, in order and within the time limit. It's the earliest that fits,
   and a visitor only stops where none fits.
-- No report is printed unless the download succeeded.
+- No report is printed unless every page that was asked for arrived, and each export had a page that
+  said it was the last. What's printed is the report on that download, for the steps and the time
+  limit on the command line.
 
 ## What's only tested
 
-The download itself: following pages, reading events and links, retrying, noticing failures and
-working out how far the exports are complete. So are the medians, the choice of each visitor's
-Monday, the printed table, and that no other choice of events would take a visitor further. The
-whole command is compared with a plain model on generated exports, and run against failing servers.
+- Asking for the right pages, and turning every item on them into an event or a link. That includes
+  who sent an event, what moment a time with a UTC offset stands for, and refusing malformed input.
+- Reading the clock before the download begins.
+- Retries, time limits and exit codes. The command is run against servers that fail for good, and
+  ones that recover, and with output that can't be written.
+- The medians, the choice of each visitor's Monday, the counts under "Left out", the warnings and
+  the layout of the report.
+- That no other choice of events would take a visitor further.
+
+The whole command is also compared with a plain model, on generated exports with differing resends,
+UTC offsets and pages that are complete to different times. The built program is run on a million
+events.
