@@ -311,7 +311,23 @@ test "whatever fails, the report is right or there is none" {
     publish_ann()
     set_peer("analytics", :flaky(50))
     run = simulate(() => run_command(two_steps))
-    expect run.stdout == if run.exit_code == 0 { report_on_ann.stdout } else { "" }
+    match run.exit_code {
+      0 => expect run.stdout == report_on_ann.stdout
+      // SIGKILL or SIGTERM may end it before it prints, or between printing and exiting.
+      137 | 143 => expect run.stdout == "" or run.stdout == report_on_ann.stdout
+      else => expect run.stdout == ""
+    }
+  })
+}
+
+test "a run that loses power just before it exits has printed the whole report" {
+  faults = "random_fault(step, 1), random_fault(step, 2), random_fault(step, 4), "
+    + "order(3850500000), dice(962625)"
+  with_servers(() => {
+    publish_ann()
+    set_peer("analytics", :flaky(50))
+    run = simulate(replay: faults, () => run_command(two_steps))
+    expect run.exit_code == 137 and run.stdout == report_on_ann.stdout
   })
 }
 
