@@ -38,7 +38,12 @@ pub fn without_resends(received: [Event]) -> List<Event> {
   by_id.values()
 }
 
-pub fn Event.visitor(self, sessions: Sessions) -> Visitor? { sessions.credit(try @sender) }
+pub fn Event.visitor(self, sessions: Sessions) -> Visitor? {
+  // Other claims say whose an event is by calling this, so it has to keep `credit`'s rules.
+  claim if @sender is some(sender) { result == sessions.credit(sender) } else { result is none }
+
+  sessions.credit(try @sender)
+}
 
 pub fn by_visitor(events: [Event], sessions: Sessions) -> Map<Visitor, List<Action>> {
   // Each visitor has all of their own actions, and nobody else's.

@@ -16,7 +16,11 @@ data Options {
 
 Options is cli.Cli { steps as "STEP", within as "--within DURATION" }
 
-fn Options.funnel(self) -> Funnel { Funnel { steps: @steps, time_limit: @within } }
+fn Options.funnel(self) -> Funnel {
+  claim result.steps == @steps and result.time_limit == @within
+
+  Funnel { steps: @steps, time_limit: @within }
+}
 
 fn main() -> u8 {
   // A download that fails never becomes a report.
