@@ -82,13 +82,13 @@ The proofs about counting start from the events and links that the download hand
   and a visitor only stops where none fits.
 - No report is printed unless every page that was asked for arrived, and each export had a page that
   said it was the last. What's printed is the report on that download, for the steps and the time
-  limit on the command line.
+  limit on the command line. A run that gets past its command line only exits with 0 if it wrote the
+  whole report.
 
 ## What's only tested
 
 - Asking for the right pages, and turning every item on them into an event or a link. That includes
   who sent an event, what moment a time with a UTC offset stands for, and refusing malformed input.
-- Reading the clock before the download begins.
 - Retries, time limits and exit codes. The command is run against servers that fail for good, and
   ones that recover, and with output that can't be written.
 - The medians, the choice of each visitor's Monday, the counts under "Left out", the warnings and

@@ -23,6 +23,9 @@ fn Options.funnel(self) -> Funnel {
 }
 
 fn main() -> u8 {
+  // The start of the run is what the clock said before the download began.
+  claim before Servers.download(_, _, started) { Clock.now returned started }
+
   // A download that fails never becomes a report.
   claim before io.write_stdout(_) { Servers.download returned _ }
 
@@ -35,7 +38,10 @@ fn main() -> u8 {
     }
   }
 
-  // There's no other way to print one. The two from cli only print the help.
+  // Unless it stops at the command line, it only exits with 0 if the whole report was written.
+  claim if result == 0 { cli.read<Options> failed _ or io.write_stdout returned _ }
+
+  // There's no other way to print a report. The two from cli only print the help.
   claim never uses Stdout except [io.write_stdout, cli.read, cli.report]
 
   options = cli.read<Options>("signup-funnel") catch e { return cli.report(e) }
