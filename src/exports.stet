@@ -45,7 +45,16 @@ pub fn Servers.from_env() -> Servers {
 // Some exporters write an empty string for an id that they don't have.
 fn given(id: Text?) -> Id? { Id.of(try id) }
 
+spec fn is_missing(id: Text?) -> Bool { id is none or id == "" }
+
 fn ExportedEvent.sender(self) -> Visitor? {
+  // A signed-in event is its account's, whatever device it came from.
+  claim match result {
+    some(:account(account)) => @account_id == account
+    some(:anonymous(session)) => @session_id == session and is_missing(@account_id)
+    none => is_missing(@session_id) and is_missing(@account_id)
+  }
+
   if given(@account_id) is some(account) {
     :account(account)
   } else {
@@ -56,7 +65,18 @@ fn ExportedEvent.sender(self) -> Visitor? {
 // A signed-in event shows that its account used its session, even if the accounts server hasn't
 // said so.
 fn ExportedEvent.link(self) -> Link? {
+  claim match result {
+    some(link) => @session_id == link.session_id and @account_id == link.account_id
+    none => is_missing(@session_id) or is_missing(@account_id)
+  }
+
   Link { session_id: try given(@session_id), account_id: try given(@account_id) }
+}
+
+fn ExportedEvent.event(self) -> Event {
+  claim result.id == @id and result.sender == @sender() and result.action.name == @name
+
+  Event { id: @id, sender: @sender(), action: Action { name: @name, time: @time.moment() } }
 }
 
 pub fn Servers.download(self, steps: [Text], started: Moment) -> Exports {
@@ -83,12 +103,9 @@ pub fn Servers.download(self, steps: [Text], started: Moment) -> Exports {
   }
 
   var events = List<Event>(), sessions = Sessions()
-  events_through = paging.each_item<ExportedEvent>(@analytics, "/events", event => {
-    if event.link() is some(link) { sessions.add(link) }
-    if steps.has(event.name) {
-      action = Action { name: event.name, time: event.time.moment() }
-      events.push(Event { id: event.id, sender: event.sender(), action })
-    }
+  events_through = paging.each_item<ExportedEvent>(@analytics, "/events", item => {
+    if item.link() is some(link) { sessions.add(link) }
+    if steps.has(item.name) { events.push(item.event()) }
   }) catch e {
     fail DownloadFailed { message: "can't download the events: {e}" }
   }
