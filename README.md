@@ -61,8 +61,10 @@ and ten million about 15 seconds and 4 GB. NOTES.md has the finer rules, such as
 
 ## What's proved
 
-The proofs about counting start from the events and links that the download hands over.
+The proofs start from the pages that arrive, once their JSON has been read.
 
+- Every link on those pages is used, and so is every event that's named after a step. None is made
+  up. An event's sender is its account, or else its session, and an event with both links them.
 - Each visitor is in at most one week, and counts at most once per step.
 - No step has more visitors than the one before it, and everyone who reached a step is in just one
   of the next step's three columns.
@@ -87,8 +89,8 @@ The proofs about counting start from the events and links that the download hand
 
 ## What's only tested
 
-- Asking for the right pages, and turning every item on them into an event or a link. That includes
-  who sent an event, what moment a time with a UTC offset stands for, and refusing malformed input.
+- Asking for the right pages, and reading their JSON. That includes what moment a time with a UTC
+  offset stands for, and refusing malformed input.
 - Retries, time limits and exit codes. The command is run against servers that fail for good, and
   ones that recover, and with output that can't be written.
 - The medians, the choice of each visitor's Monday, the counts under "Left out", the warnings and

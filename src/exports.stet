@@ -79,6 +79,21 @@ fn ExportedEvent.event(self) -> Event {
   Event { id: @id, sender: @sender(), action: Action { name: @name, time: @time.moment() } }
 }
 
+// The items on all the pages that have arrived, in order.
+spec fn events_read() -> [ExportedEvent] {
+  web.Client.get_json<paging.Page<ExportedEvent>>.calls.flat_map(call => call.result?.items else [])
+}
+
+spec fn links_read() -> [Link] {
+  web.Client.get_json<paging.Page<Link>>.calls.flat_map(call => call.result?.items else [])
+}
+
+spec fn step_events(items: [ExportedEvent], steps: [Text]) -> [Event] {
+  items.filter(item => steps.has(item.name)).map(item => item.event())
+}
+
+spec fn links_in(items: [ExportedEvent]) -> [Link] { items.filter_map(item => item.link()) }
+
 pub fn Servers.download(self, steps: [Text], started: Moment) -> Exports {
   // The exports are never taken to be more complete than any page of either says, or past
   // `started`.
@@ -102,19 +117,71 @@ pub fn Servers.download(self, steps: [Text], started: Moment) -> Exports {
       and paging.was_read_to_end<Link>()
   }
 
-  var events = List<Event>(), sessions = Sessions()
-  events_through = paging.each_item<ExportedEvent>(@analytics, "/events", item => {
-    if item.link() is some(link) { sessions.add(link) }
-    if steps.has(item.name) { events.push(item.event()) }
-  }) catch e {
+  // No item is lost, repeated, reordered or made up.
+  claim if succeeds {
+    result.events == step_events(events_read(), steps)
+      and result.sessions.links == links_in(events_read()) + links_read()
+  }
+
+  // Whatever a server's clock says, it can't have exported what hasn't happened yet.
+  var exports = Exports { events: [], sessions: Sessions(), complete_through: started }
+  exports.download_events(@analytics, steps) catch e {
     fail DownloadFailed { message: "can't download the events: {e}" }
   }
 
   // The links come second, so that they're no older than the events that need them.
-  links_through = paging.each_item<Link>(@accounts, "/links", link => sessions.add(link)) catch e {
+  exports.download_links(@accounts) catch e {
     fail DownloadFailed { message: "can't download the links: {e}" }
   }
 
-  // Whatever a server's clock says, it can't have exported what hasn't happened yet.
-  Exports { events, sessions, complete_through: min(started, min(events_through, links_through)) }
+  exports
+}
+
+fn Exports.download_events(edit self, api: web.Client, steps: [Text]) {
+  claim if succeeds {
+    @events == old @events + step_events(events_read(), steps)
+      and @sessions.links == old @sessions.links + links_in(events_read())
+  }
+
+  var reader = paging.Reader(@complete_through)
+  while reader.has_more {
+    invariant @events == old @events + step_events(events_read(), steps)
+    invariant @sessions.links == old @sessions.links + links_in(events_read())
+
+    @add_events(reader.next_page<ExportedEvent>(api, "/events"), steps)
+  }
+
+  @complete_through = reader.complete_through
+}
+
+fn Exports.add_events(edit self, items: [ExportedEvent], steps: [Text]) {
+  claim @events == old @events + step_events(items, steps)
+  claim @sessions.links == old @sessions.links + links_in(items)
+
+  for done, item in items {
+    invariant @events == old @events + step_events(items[..done], steps)
+    invariant @sessions.links == old @sessions.links + links_in(items[..done])
+
+    if item.link() is some(link) { @sessions.add(link) }
+    if steps.has(item.name) { @events.push(item.event()) }
+  }
+}
+
+fn Exports.download_links(edit self, api: web.Client) {
+  claim if succeeds { @sessions.links == old @sessions.links + links_read() }
+
+  var reader = paging.Reader(@complete_through)
+  while reader.has_more {
+    invariant @sessions.links == old @sessions.links + links_read()
+
+    spec earlier = @sessions.links
+    links = reader.next_page<Link>(api, "/links")
+    for done, link in links {
+      invariant @sessions.links == earlier + links[..done]
+
+      @sessions.add(link)
+    }
+  }
+
+  @complete_through = reader.complete_through
 }

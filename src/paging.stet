@@ -22,27 +22,32 @@ pub spec fn was_read_to_end<T: Json + Owned>() -> Bool {
   any web.Client.get_json<Page<T>> returned page { page.next_cursor is some(none) }
 }
 
-// Passes on every item, and returns the last moment for which none can be missing. That's the
-// earliest that any page gives, since what arrived during the download may belong to a page that
-// had already been read.
-pub fn each_item<T: Json + Owned>(api: web.Client, path: Url, handle: fn(T)) -> Moment {
-  claim if succeeds {
-    every_page_covers<T>(result) and any_page_stops_at<T>(result)
+// `complete_through` is the last moment for which no item can be missing. That's the earliest that
+// any page gives, since what arrived during the download may belong to a page that had already been
+// read.
+pub type Reader {
+  cursor: Text? = none,
+  followed: Set<Text> = Set(),
+  pub readonly has_more: Bool = true,
+  pub readonly complete_through: Moment,
+}
+
+pub fn Reader.new(at_most_through: Moment) -> Reader {
+  Reader { complete_through: at_most_through }
+}
+
+pub fn Reader.next_page<T: Json + Owned>(edit self, api: web.Client, path: Url) -> List<T> {
+  require @has_more
+
+  address: Url = if @cursor is some(cursor) { "{path}?cursor={cursor}" } else { path }
+  page = api.get_json<Page<T>>(address)
+  @cursor = page.next_cursor else fail error.other("a page has no next_cursor")
+  if @cursor is some(cursor) {
+    if @followed.has(cursor) { fail error.other("its pages go round in a circle") }
+    @followed.add(cursor)
   }
 
-  claim if succeeds { web.Client.get_json never failed and was_read_to_end<T>() }
-
-  var page = api.get_json<Page<T>>(path)
-  var complete_through = page.complete_through, followed = Set<Text>()
-  loop {
-    for item in page.items { handle(item) }
-
-    next = page.next_cursor else fail error.other("a page has no next_cursor")
-    cursor = next else return complete_through
-    if followed.has(cursor) { fail error.other("its pages go round in a circle") }
-    followed.add(cursor)
-
-    page = api.get_json<Page<T>>("{path}?cursor={cursor}")
-    complete_through = min(complete_through, page.complete_through)
-  }
+  @has_more = @cursor is not none
+  @complete_through = min(@complete_through, page.complete_through)
+  take page.items
 }

@@ -9,12 +9,13 @@ fn page(items: Str, cursor: Str, day: Int = 1) -> Text {
 // Returns the items, and the day through which they're complete.
 fn read_all(bodies: [Text]) -> (List<Int>, Int) {
   var http = web.FakeHttp { replies: bodies.map(body => web.reply(200, body)) }
-  var items = List<Int>()
+  var items = List<Int>(), reader = Reader(Clock.now())
   api = web.Client { site: web.site("https://analytics.example") }
   with Http = edit http {
-    complete_through = each_item<Int>(api, "/numbers", item => items.push(item))
-    (items, time.date(complete_through).day)
+    while reader.has_more { items.append(reader.next_page<Int>(api, "/numbers")) }
   }
+
+  (items, time.date(reader.complete_through).day)
 }
 
 test "an empty page isn't the end" {
