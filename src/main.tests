@@ -212,6 +212,22 @@ test "order and deadlines go by moments, and not by what the clocks read" {
   })
 }
 
+test "part of a microsecond neither brings giving up forward nor undoes it" {
+  (visited, joined, row) = each(
+    ("2027-01-04T00:00:00.0000009Z", "2027-01-07T00:00:00Z", "join 0 0 1 -"),
+    ("2027-01-04T00:00:00.0000009Z", "2027-01-06T00:00:00.0000005Z", "join 1 0 0 2d 0h"),
+    ("2027-01-04T00:00:00Z", "2027-01-06T00:00:00.0000005Z", "join 0 1 0 -"),
+  )
+  with_servers(() => {
+    items: List<Text> = [
+      stamped_event(1, "visit", visited, "phone"),
+      stamped_event(2, "join", joined, "phone"),
+    ]
+    Peers.publish(Export { items, complete_hour: 48 }, Export { complete_hour: 48 })
+    expect rows(run_command(two_steps))[1] == row
+  })
+}
+
 test "a copy that isn't named after a step doesn't displace one that is" {
   with_servers(() => {
     items: List<Text> = [event(1, "scroll", 0, "phone"), event(1, "visit", 1, "phone")]
