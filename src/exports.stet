@@ -73,8 +73,18 @@ fn ExportedEvent.link(self) -> Link? {
   Link { session_id: try given(@session_id), account_id: try given(@account_id) }
 }
 
+spec fn is_at_or_before(stamp: time.Timestamp, moment: Moment) -> Bool {
+  (seconds, nanos) = stamp.to_parts()
+  seconds * 1_000_000_000 + nanos <= moment.micros() * 1000
+}
+
 fn ExportedEvent.event(self) -> Event {
   claim result.id == @id and result.sender == @sender() and result.action.name == @name
+
+  // Rounding never moves an event to the other side of a moment, such as `complete_through`.
+  claim every moment: Moment {
+    (result.action.time <= moment) == is_at_or_before(@time, moment)
+  }
 
   Event { id: @id, sender: @sender(), action: Action { name: @name, time: @time.moment() } }
 }
