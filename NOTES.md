@@ -30,7 +30,8 @@
   the moment when the run began.
 - An event from after that time still counts, so the counts of visitors whose deadlines are still
   ahead can change in either direction.
-- A time needs a UTC offset or Z, and is rounded down to the microsecond.
+- A time needs a UTC offset or Z. An event's is rounded up to the microsecond, even into the next
+  week, and `complete_through` is rounded down. A leap second is read as the second after it.
 - A step exactly at the deadline counts, and steps at the same moment count as being in order.
 - A step can be listed twice, and then takes two events.
 - Events with the same id are one event. The copy with the earliest time is kept, or in a tie the

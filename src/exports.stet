@@ -73,6 +73,11 @@ fn ExportedEvent.link(self) -> Link? {
   Link { session_id: try given(@session_id), account_id: try given(@account_id) }
 }
 
+fn rounded_up(stamp: time.Timestamp) -> Moment {
+  (_, nanos) = stamp.to_parts()
+  if nanos % 1000 == 0 { stamp.moment() } else { stamp.moment() + 1us }
+}
+
 spec fn is_at_or_before(stamp: time.Timestamp, moment: Moment) -> Bool {
   (seconds, nanos) = stamp.to_parts()
   seconds * 1_000_000_000 + nanos <= moment.micros() * 1000
@@ -86,7 +91,7 @@ fn ExportedEvent.event(self) -> Event {
     (result.action.time <= moment) == is_at_or_before(@time, moment)
   }
 
-  Event { id: @id, sender: @sender(), action: Action { name: @name, time: @time.moment() } }
+  Event { id: @id, sender: @sender(), action: Action { name: @name, time: rounded_up(@time) } }
 }
 
 // The items on all the pages that have arrived, in order.

@@ -86,11 +86,19 @@ test "a time with a UTC offset stands for the same moment everywhere" {
     ("2027-01-04T00:00:00-03:30", 210m),
     ("2027-01-04T00:00:00-00:30", 30m),
     ("2027-01-04T14:00:00+14:00", 0h),
-    ("2027-01-03T16:00:00.000001999-08:00", 1us),
+    ("2027-01-03T16:00:00.000001000-08:00", 1us),
   )
   exports = download_with_times(json.quote(text), json.quote(text))
   expect exports.events[0].action.time == midnight + since_midnight
   expect exports.complete_through == midnight + since_midnight
+}
+
+test "an event's time is rounded up to the microsecond, and complete_through down" {
+  text = json.quote("2027-01-03T16:00:00.000001{each("001", "999")}-08:00")
+  midnight = time.Date { year: 2027, month: 1, day: 4 }.start_of_day()
+  exports = download_with_times(text, text)
+  expect exports.events[0].action.time == midnight + 2us
+  expect exports.complete_through == midnight + 1us
 }
 
 test "a time that names no one moment is refused" {
