@@ -15,6 +15,9 @@
 - **Can a resend have another name?** Events that aren't named after a step are dropped before
   resends are looked for. So a copy that's a step counts even if an earlier copy isn't one. Noticing
   that would mean holding the id of every event in the export.
+- **How long should a rate limit be waited out?** For 340 seconds a page. If the server asks for
+  more, the run fails at once, and the next starts from the first page. So an export that's larger
+  than an hourly quota never finishes. The alternative is a run that may sit waiting for hours.
 
 ## Rules that must always hold
 1. Each visitor counts at most once per step.
@@ -44,4 +47,6 @@
 - A week in which nobody started isn't listed.
 - A step that no event is named after gets a warning on standard error.
 - A page is tried up to five times, for up to a minute each, if its server is busy or unreachable.
-  Busy means 429, 500, 502, 503 or 504. Each page gets all five, however many the others took.
+  Busy means 429, 500, 502, 503 or 504. Each page gets all five, however many the others took,
+  unless its Retry-After headers add up to over 340 seconds or it says `x-should-retry: false`.
+- A page that's cut off is tried again too, unless its server only marks the end by closing.

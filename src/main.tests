@@ -287,6 +287,24 @@ test "any page is tried five times, and no more" {
   })
 }
 
+test "Retry-After is obeyed, until a page's add up to more than 340 seconds" {
+  (seconds, failed_tries, exit_code) = each((340, 1, 0), (341, 1, 1), (85, 4, 0), (86, 4, 1))
+  busy = FakeResponse { status: each(429, 503), headers: [("retry-after", "{seconds}")] }
+  with_servers(() => {
+    publish_ann()
+    Peers.fail_requests(1, failed_tries, busy)
+    started = Clock.now()
+    run = run_command(two_steps)
+    expect run.exit_code == exit_code
+    if exit_code == 0 {
+      expect run.stdout == report_on_ann.stdout
+      expect Clock.now() - started >= 1s * seconds * failed_tries
+    } else {
+      expect run.stdout == "" and Peers.requests == 1 + failed_tries
+    }
+  })
+}
+
 test "a page that's refused or malformed isn't tried again, or taken for the end" {
   page = each(0..3)
   failure =
@@ -331,7 +349,8 @@ test "whatever fails, the report is right or there is none" {
       0 => expect run.stdout == report_on_ann.stdout
       // SIGKILL or SIGTERM may end it before it prints, or between printing and exiting.
       137 | 143 => expect run.stdout == "" or run.stdout == report_on_ann.stdout
-      else => expect run.stdout == ""
+      3 => expect run.stdout == ""  // The write failed.
+      else => expect run.exit_code == 1 and run.stdout == ""
     }
   })
 }
@@ -344,6 +363,7 @@ test "a run that loses power just before it exits has printed the whole report" 
     set_peer("analytics", :flaky(50))
     run = simulate(replay: faults, () => run_command(two_steps))
     expect run.exit_code == 137 and run.stdout == report_on_ann.stdout
+    expect Peers.requests >= 3
   })
 }
 
