@@ -6,15 +6,18 @@
   event can.
 - **Whose is anonymous activity on a shared device?** Nothing in the exports says, and a guess could
   give one account another's steps. So it goes to nobody, and the report says how much was left out.
-  An account gets no credit for a step that it only took signed out on such a device.
+  An account gets no credit for a step that it only took signed out on such a device. So someone
+  who finished can turn into "gave up", or leave the report, when a second account uses their
+  session months later. With a time on each link, earlier activity could stay with the first account.
 - **Does a visitor who comes back get a new deadline?** No. The funnel is about newcomers, so the
   time limit runs from the first time that they ever took the first step.
 - **Can a later link undo giving up?** Yes. A link applies to all of its session's history, and a
   later signed-in event is a link too. So it can find a visitor an earlier step, or show that their
   device was shared, and an old week's counts then change.
 - **Can a resend have another name?** Events that aren't named after a step are dropped before
-  resends are looked for. So a copy that's a step counts even if an earlier copy isn't one. Noticing
-  that would mean holding the id of every event in the export.
+  resends are looked for. So a copy that's a step counts even if an earlier copy isn't one, and
+  adding that other name as a last step lowers an earlier step's count. Noticing such copies would
+  mean holding the id of every event in the export.
 - **How long should a rate limit be waited out?** For 340 seconds a page. If the server asks for
   more, the run fails at once, and the next starts from the first page. So an export that's larger
   than an hourly quota never finishes. The alternative is a run that may sit waiting for hours.
@@ -40,7 +43,8 @@
 - Events with the same id are one event. The copy with the earliest time is kept, or in a tie the
   first to be received.
 - A session with no link is a visitor of its own.
-- An event with both a session and an account links the two, whether or not it's a step.
+- An event with both a session and an account links the two, even if it isn't a step or is dropped
+  as a resend.
 - An event's empty session or account id counts as missing, and an event with neither is left out.
   Any other malformed event, link or page fails the run, and so does a cursor that comes up twice.
 - The counts under "Left out" only cover events that are named after a step.

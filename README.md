@@ -61,7 +61,8 @@ and ten million about 15 seconds and 4 GB. NOTES.md has the finer rules, such as
 
 ## What's proved
 
-The proofs start from the pages that arrive, once their JSON has been read.
+The proofs start from the pages that arrive, once their JSON has been read. Events' times are
+compared after rounding up to the microsecond.
 
 - Every link on those pages is used, and so is every event that's named after a step. None is made
   up. An event's sender is its account, or else its session, and an event with both links them.
@@ -95,7 +96,7 @@ The proofs start from the pages that arrive, once their JSON has been read.
   ones that recover, and with output that can't be written.
 - The medians, the choice of each visitor's Monday, the counts under "Left out", the warnings and
   the layout of the report.
-- That no other choice of events would take a visitor further.
+- That no other choice of events would take a visitor further, from the same first step.
 
 The whole command is also compared with a plain model, on generated exports with differing resends,
 UTC offsets and pages that are complete to different times. The built program is run on a million

@@ -236,6 +236,19 @@ test "a copy that isn't named after a step doesn't displace one that is" {
   })
 }
 
+test "a device that turns out to be shared loses its earlier signed-out steps" {
+  by_bob = each(event(3, "scroll", 90, "phone", "bob"), event(1, "visit", 90, "phone", "bob"))
+  with_servers(() => {
+    var items: List<Text> = [event(1, "visit", 0, "phone", "ann"), event(2, "join", 5, "phone")]
+    Peers.publish(Export { items, complete_hour: 48 }, Export { complete_hour: 48 })
+    expect rows(run_command(two_steps))[1] == "join 1 0 0 5h 0m"
+
+    items.push(by_bob)
+    Peers.publish(Export { items, complete_hour: 99 }, Export { complete_hour: 99 })
+    expect rows(run_command(two_steps))[1] == "join 0 1 0 -"
+  })
+}
+
 test "a step that no event has gets a warning" {
   with_servers(() => {
     publish_ann()
