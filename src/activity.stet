@@ -81,7 +81,7 @@ pub proof fn late_events_leave_the_rest(known: [Event], eventually: [Event], mom
   prove every event: Event {
     if event.action.time <= moment { first_copy(known, event) == first_copy(eventually, event) }
   } by {
-    first_copy_is_not_late(known, event, moment)
+    first_copy_is_not_late(known, event, moment)       // A first copy is never a late event.
     first_copy_is_not_late(eventually, event, moment)  // So both are in the part that's the same.
   }
 }

@@ -173,10 +173,7 @@ fn Exports.add_events(edit self, items: [ExportedEvent], steps: [Text]) {
   claim @events == old @events + step_events(items, steps)
   claim @sessions.links == old @sessions.links + links_in(items)
 
-  for done, item in items {
-    invariant @events == old @events + step_events(items[..done], steps)
-    invariant @sessions.links == old @sessions.links + links_in(items[..done])
-
+  for item in items {
     if item.link() is some(link) { @sessions.add(link) }
     if steps.has(item.name) { @events.push(item.event()) }
   }
