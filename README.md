@@ -64,7 +64,7 @@ and ten million about 15 seconds and 4 GB. NOTES.md has the finer rules, such as
 The proofs start from the pages that arrive, once their JSON has been read. Events' times are
 compared after rounding up to the microsecond.
 
-- Every link on those pages is used, and so is every event that's named after a step. None is made
+- The download loses no link on those pages and no event that's named after a step, and makes none
   up. An event's sender is its account, or else its session, and an event with both links them.
 - Each visitor is in at most one week, and counts at most once per step.
 - No step has more visitors than the one before it, and everyone who reached a step is in just one
@@ -92,10 +92,10 @@ compared after rounding up to the microsecond.
 
 - Asking for the right pages, and reading their JSON. That includes what moment a time with a UTC
   offset stands for, and refusing malformed input.
-- Retries, time limits and exit codes. The command is run against servers that fail for good, and
-  ones that recover, and with output that can't be written.
+- Retries, time limits and each failure's exit code. The command is run against servers that fail
+  for good, and ones that recover, and with output that can't be written.
 - The medians, the choice of each visitor's Monday, the counts under "Left out", the warnings and
-  the layout of the report.
+  the layout of the report, including which column each count is printed in.
 - That no other choice of events would take a visitor further, from the same first step.
 
 The whole command is also compared with a plain model, on generated exports with differing resends,
